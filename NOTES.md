@@ -1,0 +1,14 @@
+# Notes
+
+## Open questions
+- **What is "silent longer than the user allows"?** It's taken to be the whole time between the two readings around a row, and not the time since the earlier one. So a long silence is empty from end to end. A silence of exactly the allowed length is still bridged.
+- **What if two events have the same time?** Each gets a row, so that time appears twice. At most one of those rows is a regular one.
+
+## Rules that must always hold
+1. An estimate is never passed off as a measurement: it's always marked as interpolated, and a temperature that's marked as measured is what that probe read at exactly that time.
+2. Nothing is estimated before a probe's first reading, after its last, or in a silence longer than I allow. Everywhere else, I get a temperature.
+3. An estimate lies on the straight line between the readings on either side of it.
+4. Every event appears once, at its exact time.
+5. The regular rows are exactly as far apart as I asked, none is missing, and time never runs backward.
+6. A damaged record never becomes a temperature or an event. I'm told about it, and it doesn't cost me the good records around it.
+7. Converting a log never changes it.
