@@ -1,0 +1,10 @@
+// Times and temperatures are exact, so the output never depends on floating-point rounding.
+
+// Milliseconds since the log was started.
+pub type Time = u32
+
+// Tenths of a degree Celsius.
+pub type Temperature = i16
+
+// A length of time that the user chose, in milliseconds.
+pub type Span = Int where 0 <= it <= 1 << 60
