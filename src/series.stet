@@ -14,6 +14,62 @@ spec fn is_in_order(readings: [Reading]) -> Bool {
   }
 }
 
+// Takes a probe's readings in any order. A reading that's repeated counts once. If the readings for
+// one time disagree, there's no telling which is right, so all of them are left out, and that time
+// is listed in the second result.
+pub fn Series.from_readings(readings: [Reading]) -> (Series, List<Time>) {
+  claim every reading in result.0.readings {
+    readings.has(reading) and not is_disputed(reading, readings)
+  }
+
+  claim every reading in readings {
+    if is_disputed(reading, readings) {
+      result.1.has(reading.time)
+    } else {
+      result.0.readings.has(reading)
+    }
+  }
+
+  var sorted = copy readings
+  sorted.sort_by_int(reading => reading.time)
+
+  var kept = List<Reading>(), disputed = List<Time>(), start: Size = 0
+  while start < sorted.size {
+    invariant every reading in kept { sorted.has(reading) and not is_disputed(reading, sorted) }
+    invariant every i in 0..start {
+      if is_disputed(sorted[i], sorted) {
+        disputed.has(sorted[i].time)
+      } else {
+        kept.has(sorted[i])
+      }
+    }
+
+    invariant every i in 0..start {
+      every j in start..sorted.size { sorted[i].time < sorted[j].time }
+    }
+
+    first = sorted[start]
+    end = sorted.partition_point(reading => reading.time <= first.time)
+    if sorted[start..end].all(reading => reading == first) {
+      kept.push(first)
+    } else {
+      disputed.push(first.time)
+    }
+
+    start = end
+  }
+
+  prove every reading in readings {
+    is_disputed(reading, readings) == is_disputed(reading, sorted)
+  }
+
+  (Series { readings: kept }, disputed)
+}
+
+spec fn is_disputed(reading: Reading, readings: [Reading]) -> Bool {
+  readings.any(other => other.time == reading.time and other.temperature != reading.temperature)
+}
+
 // `max_gap` is the longest time between two readings that an estimate may bridge.
 pub fn Series.value_at(self, time: Time, max_gap: Span) -> Value {
   // A value is called measured exactly when the probe read it at this time.

@@ -2,7 +2,19 @@ fn readings_of(pairs: [(Time, Temperature)]) -> List<Reading> {
   pairs.map(((time, temperature)) => Reading { time, temperature })
 }
 
-fn series_of(pairs: [(Time, Temperature)]) -> Series { Series { readings: readings_of(pairs) } }
+fn series_of(pairs: [(Time, Temperature)]) -> Series { Series.from_readings(readings_of(pairs)).0 }
+
+test "readings are put in order, and a repeat counts once" {
+  (series, disputed) = Series.from_readings(readings_of([(30, 3), (10, 1), (20, 2), (10, 1)]))
+  expect series.readings == readings_of([(10, 1), (20, 2), (30, 3)])
+  expect disputed.is_empty()
+}
+
+test "readings that disagree are all left out, even if most of them agree" {
+  (series, disputed) = Series.from_readings(readings_of([(20, 2), (10, 1), (20, 9), (20, 2)]))
+  expect series.readings == readings_of([(10, 1)])
+  expect disputed == [20]
+}
 
 test "a reading is measured, and a time between two is interpolated" {
   beans = series_of([(1000, 1500), (3000, 1540)])
