@@ -1,0 +1,67 @@
+// Reads the header of a log, which FORMAT.md describes.
+must not panic
+
+import crc
+import cursor
+import ./names
+
+const magic = "ROASTLOG"
+const supported_version = 1
+
+pub data Header { probe_names: List<Text>, checksum: u32, size: Size }
+
+pub type Problem =
+  | not_a_log
+  | unknown_version(u8)
+  | cut_short
+  | bad_checksum
+  | bad_name
+  | same_names
+
+Problem is Shown {
+  fn text(self) -> LogLine {
+    match self {
+      :not_a_log => "it isn't a roast log"
+      :unknown_version(version) => "it's a version {version} log, and only version 1 can be read"
+      :cut_short => "its header is cut short"
+      :bad_checksum => "its header is damaged: the checksum doesn't match"
+      :bad_name => "a probe's name is empty, isn't UTF-8 or has a control character"
+      :same_names => "two probes have the same name"
+    }
+  }
+}
+
+pub fn read(log: [u8]) -> Header fails Problem {
+  claim if succeeds { result.size <= log.size }
+
+  if not log.starts_with(magic) { fail :not_a_log }
+  (raw_names, checked_size) = read_fields(log) catch cursor.Error(_) { fail Problem.cut_short }
+  checksum = log.le32(checked_size) else fail :cut_short
+  if checksum != crc.crc32(0, log[..checked_size]) { fail :bad_checksum }
+
+  var probe_names = List<Text>()
+  for raw_name in raw_names {
+    name = names.read(raw_name) else fail :bad_name
+    if probe_names.has(name) { fail :same_names }
+    probe_names.push(name)
+  }
+
+  Header { probe_names, checksum, size: checked_size + 4 }
+}
+
+// Returns the bytes of each probe's name, and the position of the checksum.
+fn read_fields(log: [u8]) -> (List<[u8]>, Size) {
+  var fields = cursor.new(log)
+  _ = fields.bytes(magic.size)
+  version = fields.u8()
+  if version != supported_version { fail Problem.unknown_version(version) }
+  _batch_number = fields.le32()  // Its only job is to give each log its own checksums.
+
+  var raw_names = List<[u8]>()
+  for _ in 0..fields.u8() {
+    size = fields.u8()
+    raw_names.push(fields.bytes(size))
+  }
+
+  (raw_names, fields.position())
+}
