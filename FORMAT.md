@@ -18,3 +18,23 @@ A log is a header, then any number of readings and events, and then an end recor
 | 4 | u32 | The checksum of all the bytes above |
 
 Probes are numbered from 0 in this order, and no two have the same name. The header gives no sampling rates, since each reading has its own time.
+
+## Records
+
+| Bytes | Type | Meaning |
+|-|-|-|
+| 1 | u8 | The marker 0xFE, which never occurs in UTF-8, so no label can pass for a record |
+| 1 | ASCII | The kind: `R`, `E` or `Z` |
+| 1 | u8 | The size of the payload in bytes |
+| varies | | The payload |
+| 4 | u32 | The checksum of the record's bytes above, continued from the header's checksum |
+
+In zlib's terms, the checksum is `crc32(header_checksum, marker + kind + size + payload)`. So a record that's left over from another batch doesn't pass as one of this batch's.
+
+| Kind | What it is | Payload |
+|-|-|-|
+| `R` | A reading | u32 time, u8 probe number, i16 temperature |
+| `E` | An event | u32 time, and then its label, which is a name of up to 251 bytes |
+| `Z` | The end of the log | Nothing |
+
+A time is in milliseconds since the log was started. A temperature is in tenths of a degree Celsius, and can't be below absolute zero, so the lowest is -2731. Readings and events may come in any order, so a logger can buffer each probe separately.
