@@ -38,3 +38,17 @@ In zlib's terms, the checksum is `crc32(header_checksum, marker + kind + size + 
 | `Z` | The end of the log | Nothing |
 
 A time is in milliseconds since the log was started. A temperature is in tenths of a degree Celsius, and can't be below absolute zero, so the lowest is -2731. Readings and events may come in any order, so a logger can buffer each probe separately.
+
+## Damage
+
+A damaged header is fatal, since no record can be verified without it. Any other damage is reported, and the rest of the log is converted.
+
+| Damage | What the converter does |
+|-|-|
+| A missing marker, a wrong checksum or a record that's cut short | Skips to the next byte at which an intact record starts. It doesn't trust the damaged record's size. |
+| A record with the right checksum that breaks a rule above | Skips that record. |
+| Different temperatures for one probe at one time | Leaves them all out. A reading that's simply repeated counts once, and isn't damage. |
+| No end record | Warns that the log may be incomplete. |
+| Bytes after the end record | Ignores them. |
+
+Records aren't numbered, so if whole ones are removed from the middle of a log, it looks as if they were never written.

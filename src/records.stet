@@ -42,6 +42,23 @@ pub fn frame_at(log: [u8], start: Size, header_checksum: u32) -> Frame fails Pro
   Frame { kind, payload: log[start + prefix_size..payload_end], end: payload_end + checksum_size }
 }
 
+// Returns the first position from `start` on that has an intact record, or else the log's size.
+pub fn next_intact(log: [u8], start: Size, header_checksum: u32) -> Size {
+  require start <= log.size
+  claim start <= result <= log.size
+  claim result == log.size or is_intact(log, result, header_checksum)
+
+  // Recovery never jumps over a good record.
+  claim every position in start..result { not is_intact(log, position, header_checksum) }
+
+  for position in start..log.size {
+    _ = frame_at(log, position, header_checksum) catch _ { continue }
+    return position
+  }
+
+  log.size
+}
+
 // Whether a whole record starts here, with the checksum that it should have.
 spec fn is_intact(log: [u8], start: Int, header_checksum: u32) -> Bool {
   if start < 0 or start + 3 > log.size or log[start] != 0xfe { return false }

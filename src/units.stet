@@ -8,3 +8,9 @@ pub type Temperature = i16
 
 // A length of time that the user chose, in milliseconds.
 pub type Span = Int where 0 <= it <= 1 << 60
+
+type Seconds = Decimal(3)
+
+pub fn seconds_text(time: Time) -> Text { Seconds.units(time).text() }
+
+expect seconds_text(0) == "0.000" and seconds_text(512_034) == "512.034"

@@ -1,0 +1,88 @@
+// Reads a whole log, keeping what's intact and listing what isn't.
+import ./header { Header }
+import ./records
+import ./series { Reading, Series }
+import ./timeline { Event }
+import ./units { Time, seconds_text }
+
+pub data Probe { name: Text, series: Series }
+
+pub data Roast { probes: List<Probe>, events: List<Event>, damage: List<Damage> }
+
+pub type Damage =
+  | skipped(start: Size, end: Size, records.Problem)
+  | after_end(start: Size, end: Size)
+  | no_end
+  | disputed(probe_name: Text, Time)
+
+pub fn Damage.message(self) -> Text {
+  match self {
+    :skipped(start, end, problem) => "skipped {byte_range_text(start, end)}: {problem.message}"
+    :after_end(start, end) => "skipped {byte_range_text(start, end)}: the log has already ended"
+    :no_end => "there's no end record, so the log may be incomplete"
+    :disputed(probe_name, time) =>
+      "skipped the readings of {probe_name} at {seconds_text(time)} s: they disagree"
+  }
+}
+
+fn byte_range_text(start: Size, end: Size) -> Text {
+  "{(end - start).with_noun("byte", "bytes")} at offset {start}"
+}
+
+pub fn read(log: [u8]) -> Roast fails header.Problem {
+  head = header.read(log)
+  Contents { readings, events, damage: record_damage } = take read_records(log, head)
+
+  var probes = List<Probe>(), damage = record_damage
+  for number, name in head.probe_names {
+    (series, disputed_times) = Series.from_readings(readings[number])
+    probes.push(Probe { name, series })
+    for time in disputed_times { damage.push(:disputed(name, time)) }
+  }
+
+  Roast { probes, events, damage }
+}
+
+// The time of the latest reading or event, if there is any.
+pub fn Roast.last_time(self) -> Time? {
+  reading_times = @probes.filter_map(probe => probe.series.readings.last()?.time)
+  (reading_times + @events.map(event => event.time)).max()
+}
+
+// What the records hold, in the file's order. There's a list of readings for each probe.
+type Contents { readings: List<List<Reading>>, events: List<Event> = [], damage: List<Damage> = [] }
+
+fn read_records(log: [u8], head: Header) -> Contents {
+  claim terminates
+  claim result.readings.size == head.probe_names.size
+
+  probe_count = head.probe_names.size
+  var contents = Contents { readings: List.filled(probe_count, List<Reading>()) }
+  var position = head.size
+  while position < log.size {
+    start = position
+    frame = records.frame_at(log, start, head.checksum) catch problem {
+      position = records.next_intact(log, start + 1, head.checksum)
+      contents.damage.push(:skipped(start, position, problem))
+      continue
+    }
+
+    position = frame.end
+    record = frame.decode(probe_count) catch problem {
+      contents.damage.push(:skipped(start, position, problem))
+      continue
+    }
+
+    match record {
+      :reading(probe, reading) => contents.readings[probe].push(reading)
+      :event(event) => contents.events.push(event)
+      :end => {
+        if position < log.size { contents.damage.push(:after_end(position, log.size)) }
+        return contents
+      }
+    }
+  }
+
+  contents.damage.push(:no_end)
+  contents
+}
