@@ -50,7 +50,7 @@ pub fn Timeline.new(events: [Event], spacing: Spacing, end: Time) -> Timeline {
   Timeline { events: sorted, spacing, end }
 }
 
-Timeline is Iterator {
+pub Timeline is Iterator {
   // An event at a regular time shares that row. A row holds one event, so any others at that time
   // follow in rows of their own.
   fn next(edit self) -> Row? {

@@ -14,3 +14,9 @@ type Seconds = Decimal(3)
 pub fn seconds_text(time: Time) -> Text { Seconds.units(time).text() }
 
 expect seconds_text(0) == "0.000" and seconds_text(512_034) == "512.034"
+
+type Degrees = Decimal(1)
+
+pub fn degrees_text(temperature: Temperature) -> Text { Degrees.units(temperature).text() }
+
+expect degrees_text(2000) == "200.0" and degrees_text(0) == "0.0" and degrees_text(-5) == "-0.5"
