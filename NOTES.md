@@ -12,3 +12,14 @@
 5. The regular rows are exactly as far apart as I asked, none is missing, and time never runs backward.
 6. A damaged record never becomes a temperature or an event. I'm told about it, and it doesn't cost me the good records around it.
 7. Converting a log never changes it.
+
+## Other rules
+- Estimates are rounded to a tenth of a degree, and a tie goes to the warmer one.
+- A reading that falls between rows gets no row of its own. It only feeds the estimates around it.
+- A reading that's lost to damage counts as silence, so it's bridged like any other if the gap is short enough.
+- Events at the same time keep the log's order.
+- A log with no readings or events gives only the headings.
+- The CSV is UTF-8 with LF line endings and no byte-order mark.
+- A label or a probe's name that a spreadsheet would run as a formula gets a `'` in front. In a row that has such a label or a negative temperature, every cell may be quoted.
+- Damage is reported before the CSV is written. A damaged stretch gets one line, with the problem that was found at its start.
+- The whole log is held in memory, and the CSV isn't.
