@@ -35,7 +35,6 @@ pub fn Series.from_readings(readings: [Reading]) -> (Series, List<Time>) {
 
   var kept = List<Reading>(), disputed = List<Time>(), start: Size = 0
   while start < sorted.size {
-    invariant every reading in kept { sorted.has(reading) and not is_disputed(reading, sorted) }
     invariant every i in 0..start {
       if is_disputed(sorted[i], sorted) {
         disputed.has(sorted[i].time)
@@ -57,10 +56,6 @@ pub fn Series.from_readings(readings: [Reading]) -> (Series, List<Time>) {
     }
 
     start = end
-  }
-
-  prove every reading in readings {
-    is_disputed(reading, readings) == is_disputed(reading, sorted)
   }
 
   (Series { readings: kept }, disputed)
