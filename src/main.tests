@@ -53,6 +53,38 @@ test "the user picks the spacing and the longest silence" with scenarios {
   })
 }
 
+// Whether the row at 1 s has an estimate, if the probe is silent from 0 s for this long.
+fn is_bridged(silence_ms: u32, command: Str) -> Bool {
+  var logger = Logger(["bean"])
+  logger.reading(0, 0, 1900)
+  logger.reading(silence_ms, 0, 1900)
+  logger.end()
+  write_file("log", logger.bytes)
+
+  output = run_command(command).stdout
+  row = output.lines()[2]
+  if row == "1.000,regular,,," { return false }
+  expect row == "1.000,regular,,190.0,interpolated"
+  true
+}
+
+test "by default, the longest silence that's bridged is 5 s" with scenarios {
+  with_tool(() => {
+    expect is_bridged(5000, "log")
+    expect not is_bridged(5001, "log")
+  })
+}
+
+test "the longest silence is never rounded up, and 0 allows none" with scenarios {
+  with_tool(() => {
+    for gap in ["0s", "1999.001ms", "1999.9ms", "1999.999ms"] {
+      expect not is_bridged(2000, "log --max-gap {gap}")
+    }
+
+    expect is_bridged(1999, "log -g 1999.001ms")
+  })
+}
+
 test "a spacing or a silence that makes no sense is refused" with scenarios {
   with_tool(() => {
     for option in ["--every 0s", "--every 1500us", "--every -1s", "--every 5", "--max-gap -1s"] {
