@@ -34,6 +34,13 @@ Problem is Shown {
 pub fn read(log: [u8]) -> Header fails Problem {
   claim if succeeds { result.size <= log.size }
 
+  // Every probe has a valid name of its own.
+  claim if succeeds {
+    every i, name in result.probe_names {
+      names.is_name(name) and not result.probe_names[..i].has(name)
+    }
+  }
+
   if not log.starts_with(magic) { fail :not_a_log }
   (raw_names, checked_size) = read_fields(log) catch cursor.Error(_) { fail Problem.cut_short }
   checksum = log.le32(checked_size) else fail :cut_short

@@ -25,5 +25,6 @@ test "a header with any bit flipped is refused" {
 
 test "names have to be usable as columns" {
   expect read(Logger(["bean", ""]).bytes) fails :bad_name
+  expect read(Logger(["bean", each("\u{1b}[2J", "a\u{1f}", "a\u{7f}")]).bytes) fails :bad_name
   expect read(Logger(["bean", "exhaust", "bean"]).bytes) fails :same_names
 }

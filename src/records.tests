@@ -35,6 +35,11 @@ test "a record that breaks the format is refused, though its checksum is right" 
   expect written_by(log => log.event(0, "")) fails :bad_label
 }
 
+test "a label with a control character is refused" {
+  label = each("\u{1b}[2J", "a\u{1f}", "a\u{7f}")
+  expect written_by(log => log.event(0, label)) fails :bad_label
+}
+
 test "a record from another batch is refused" {
   var other = Logger(["bean"], batch_number: 1)
   start = other.bytes.size
