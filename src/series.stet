@@ -30,6 +30,13 @@ pub fn Series.from_readings(readings: [Reading]) -> (Series, List<Time>) {
     }
   }
 
+  // Sound readings are never called damaged: a time is listed only if it's disputed, and only once.
+  claim every time in result.1 {
+    readings.any(reading => reading.time == time and is_disputed(reading, readings))
+  }
+
+  claim every i in 1..result.1.size { result.1[i - 1] < result.1[i] }
+
   var sorted = copy readings
   sorted.sort_by_int(reading => reading.time)
 
@@ -98,12 +105,13 @@ pub fn Series.value_at(self, time: Time, max_gap: Span) -> Value {
   :interpolated(interpolate(before, after, time))
 }
 
-// Whether the estimate is within half of a tenth of a degree of the line between the readings.
+// Whether the estimate is the tenth of a degree that's nearest to the line between the readings, or
+// the warmer one if two are as near.
 spec fn is_on_line(before: Reading, after: Reading, time: Int, estimate: Int) -> Bool {
   gap = after.time - before.time
   line_times_gap =
     before.temperature * (after.time - time) + after.temperature * (time - before.time)
-  -gap <= 2 * (estimate * gap - line_times_gap) <= gap
+  -gap < 2 * (estimate * gap - line_times_gap) <= gap
 }
 
 // Rounds to the nearest tenth of a degree, and a tie to the warmer one.

@@ -16,6 +16,20 @@ test "readings that disagree are all left out, even if most of them agree" {
   expect disputed == [20]
 }
 
+test "each disputed time is listed once, and the times next to it aren't" {
+  pairs: List<(Time, Temperature)> = [
+    (3, 1),
+    (1, 1),
+    (2, 5),
+    (3, 2),
+    (1, 2),
+    (2, 5),
+    (3, 3),
+    (4, 1),
+  ]
+  expect Series.from_readings(readings_of(pairs)).1 == [1, 3]
+}
+
 test "a reading is measured, and a time between two is interpolated" {
   beans = series_of([(1000, 1500), (3000, 1540)])
   expect beans.value_at(1000, 5000) == :measured(1500)
