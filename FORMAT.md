@@ -46,6 +46,7 @@ A damaged header is fatal, since no record can be verified without it. Any other
 | Damage | What the converter does |
 |-|-|
 | A missing marker, a wrong checksum or a record that's cut short | Skips to the next byte at which an intact record starts. It doesn't trust the damaged record's size. |
+| No intact record after a checksum that matches, but one that starts inside it | Keeps both, and warns that bytes are missing. This happens if a checksum loses its last bytes, and the next record begins with the same ones. |
 | A record with the right checksum that breaks a rule above | Skips that record. |
 | Different temperatures for one probe at one time | Leaves them all out. A reading that's simply repeated counts once, and isn't damage. |
 | No end record | Warns that the log may be incomplete. |

@@ -32,7 +32,7 @@ Problem is Shown {
 }
 
 pub fn read(log: [u8]) -> Header fails Problem {
-  claim if succeeds { result.size <= log.size }
+  claim if succeeds { 18 <= result.size <= log.size }
 
   // Every probe has a valid name of its own.
   claim if succeeds {

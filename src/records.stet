@@ -10,7 +10,7 @@ import ./units { Temperature }
 
 const marker: u8 = 0xfe
 const prefix_size = 3  // The marker, the kind and the payload's size.
-const checksum_size = 4
+pub const checksum_size = 4
 const coldest: Temperature = -2731
 
 pub type Record = reading(probe: Size, Reading) | event(Event) | end

@@ -11,6 +11,7 @@ pub data Roast { probes: List<Probe>, events: List<Event>, damage: List<Damage> 
 
 pub type Damage =
   | skipped(start: Size, end: Size, records.Problem)
+  | overlap(start: Size)
   | after_end(start: Size, end: Size)
   | no_end
   | disputed(probe_name: Text, Time)
@@ -18,6 +19,7 @@ pub type Damage =
 pub fn Damage.message(self) -> Text {
   match self {
     :skipped(start, end, problem) => "skipped {byte_range_text(start, end)}: {problem.message}"
+    :overlap(start) => "bytes are missing at offset {start}: a record starts inside a checksum"
     :after_end(start, end) => "skipped {byte_range_text(start, end)}: the log has already ended"
     :no_end => "there's no end record, so the log may be incomplete"
     :disputed(probe_name, time) =>
@@ -53,6 +55,7 @@ pub fn Roast.last_time(self) -> Time? {
 type Contents { readings: List<List<Reading>>, events: List<Event> = [], damage: List<Damage> = [] }
 
 fn read_records(log: [u8], head: Header) -> Contents {
+  require head.size >= records.checksum_size
   claim terminates
   claim result.readings.size == head.probe_names.size
 
@@ -60,10 +63,19 @@ fn read_records(log: [u8], head: Header) -> Contents {
   var contents = Contents { readings: List.filled(probe_count, List<Reading>()) }
   var position = head.size
   while position < log.size {
+    // A step back is followed by a whole record, which is longer.
+    decreases log.size
+      - position
+      + if records.is_intact(log, position, head.checksum) { 0 } else { 5 }
+
     start = position
     frame = records.frame_at(log, start, head.checksum) catch problem {
-      position = records.next_intact(log, start + 1, head.checksum)
-      contents.damage.push(:skipped(start, position, problem))
+      // A checksum that has lost its last bytes still matches if the next record begins with the
+      // same ones. So the search starts at the checksum that was just read.
+      position = records.next_intact(log, start - records.checksum_size, head.checksum)
+      contents.damage.push(
+        if position < start { :overlap(position) } else { :skipped(start, position, problem) }
+      )
       continue
     }
 

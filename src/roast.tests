@@ -69,6 +69,30 @@ test "another batch that follows an unfinished log isn't mixed into it" {
   expect roast.damage == [:skipped(65, 109, :no_marker), :no_end]
 }
 
+test "a checksum that loses its last bytes doesn't swallow a record that begins with the same ones" {
+  // At these times, the reading's checksum ends with that many of the event's first bytes.
+  (time, lost) = each((254, 1), (55_381, 2), (9_746_263, 3))
+  var logger = Logger(["bean"])
+  logger.reading(u32(time), 0, 1900)
+  logger.event(500, "first crack")
+  logger.end()
+
+  roast = read(logger.bytes[..37 - lost] + logger.bytes[37..])
+  expect times(roast) == [u32(time)]
+  expect roast.events == [Event { time: 500, label: "first crack" }]
+  expect messages(roast)
+    == ["bytes are missing at offset {37 - lost}: a record starts inside a checksum"]
+}
+
+test "the header's checksum doesn't swallow the first record either" {
+  var logger = Logger(["bean"], batch_number: 97)  // This header's checksum ends with the marker.
+  logger.reading(0, 0, 1900)
+  logger.end()
+
+  roast = read(logger.bytes[..22] + logger.bytes[23..])
+  expect times(roast) == [0] and roast.damage == [:overlap(22)]
+}
+
 type Harm = flip(bit: Bit) | lose_byte | extra_byte(u8) | cut_off
 type Bit = Int where 0 <= it < 8
 
