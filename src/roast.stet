@@ -1,5 +1,6 @@
 // Reads a whole log, keeping what's intact and listing what isn't.
 import ./header { Header }
+import ./layout
 import ./records
 import ./series { Reading, Series }
 import ./timeline { Event }
@@ -59,10 +60,24 @@ fn read_records(log: [u8], head: Header) -> Contents {
   claim terminates
   claim result.readings.size == head.probe_names.size
 
+  // The readings and events are those of the log's intact records: all of them, and no others.
+  claim result.events == layout.events_at(log, head, layout.starts(log, head))
+  claim every probe, readings in result.readings {
+    readings == layout.readings_at(log, head, layout.starts(log, head), probe)
+  }
+
   probe_count = head.probe_names.size
   var contents = Contents { readings: List.filled(probe_count, List<Reading>()) }
   var position = head.size
+  spec var done: List<Int> = []
   while position < log.size {
+    invariant layout.starts(log, head)
+      == done + layout.starts_from(log, head, layout.search_start(log, head, position))
+    invariant contents.events == layout.events_at(log, head, done)
+    invariant every probe, readings in contents.readings {
+      readings == layout.readings_at(log, head, done, probe)
+    }
+
     // A step back is followed by a whole record, which is longer.
     decreases log.size
       - position
@@ -73,6 +88,7 @@ fn read_records(log: [u8], head: Header) -> Contents {
       // A checksum that has lost its last bytes still matches if the next record begins with the
       // same ones. So the search starts at the checksum that was just read.
       position = records.next_intact(log, start - records.checksum_size, head.checksum)
+      proof layout.damage_has_no_starts(log, head, start - 4, position)
       contents.damage.push(
         if position < start { :overlap(position) } else { :skipped(start, position, problem) }
       )
@@ -80,6 +96,7 @@ fn read_records(log: [u8], head: Header) -> Contents {
     }
 
     position = frame.end
+    spec done = done + [start]
     record = frame.decode(probe_count) catch problem {
       contents.damage.push(:skipped(start, position, problem))
       continue
