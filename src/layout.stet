@@ -46,6 +46,35 @@ spec fn reading_in(record: Record?, probe: Int) -> Reading? {
   if record is some(:reading(number, reading)) and number == probe { reading } else { none }
 }
 
+// Whether there's nothing but valid records from here on, of which the last is the end record.
+pub spec fn is_sound_from(log: [u8], head: Header, position: Int) -> Bool {
+  decreases log.size - position
+
+  record = record_at(log, head, position) else return false
+  end = record_end(log, position)
+  if record is :end { end == log.size } else { is_sound_from(log, head, end) }
+}
+
+// Whether the byte at `offset` is part of a valid record that starts at one of these positions.
+pub spec fn is_used(log: [u8], head: Header, positions: [Int], offset: Int) -> Bool {
+  any start in positions {
+    record_at(log, head, start) is not none and start <= offset < record_end(log, start)
+  }
+}
+
+// Whether these bytes are one record that breaks a rule, or a stretch where no intact one starts.
+pub spec fn is_unusable(log: [u8], head: Header, start: Int, end: Int) -> Bool {
+  if is_intact(log, start, head.checksum) {
+    record_at(log, head, start) is none and end == record_end(log, start)
+  } else {
+    every position in start..end { not is_intact(log, position, head.checksum) }
+  }
+}
+
+pub spec fn has_end(log: [u8], head: Header, positions: [Int]) -> Bool {
+  any start in positions { record_at(log, head, start) is some(:end) }
+}
+
 pub proof fn damage_has_no_starts(log: [u8], head: Header, start: Int, end: Int) {
   require start <= end <= log.size
   require every position in start..end { not is_intact(log, position, head.checksum) }

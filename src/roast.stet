@@ -66,6 +66,17 @@ fn read_records(log: [u8], head: Header) -> Contents {
     readings == layout.readings_at(log, head, layout.starts(log, head), probe)
   }
 
+  // Each byte that isn't used is reported as skipped.
+  claim every offset in head.size..log.size {
+    layout.is_used(log, head, layout.starts(log, head), offset)
+      or is_reported(result.damage, offset)
+  }
+
+  // There's a report exactly when the log isn't sound, and nothing good is said to be skipped.
+  claim result.damage.is_empty() == layout.is_sound_from(log, head, head.size)
+  claim result.damage.has(:no_end) == not layout.has_end(log, head, layout.starts(log, head))
+  claim every damage in result.damage { is_justified(damage, log, head) }
+
   probe_count = head.probe_names.size
   var contents = Contents { readings: List.filled(probe_count, List<Reading>()) }
   var position = head.size
@@ -77,6 +88,15 @@ fn read_records(log: [u8], head: Header) -> Contents {
     invariant every probe, readings in contents.readings {
       readings == layout.readings_at(log, head, done, probe)
     }
+
+    invariant every offset in head.size..position {
+      layout.is_used(log, head, done, offset) or is_reported(contents.damage, offset)
+    }
+
+    invariant layout.is_sound_from(log, head, head.size)
+      == (contents.damage.is_empty() and layout.is_sound_from(log, head, position))
+    invariant not contents.damage.has(:no_end) and not layout.has_end(log, head, done)
+    invariant every damage in contents.damage { is_justified(damage, log, head) }
 
     // A step back is followed by a whole record, which is longer.
     decreases log.size
@@ -114,4 +134,21 @@ fn read_records(log: [u8], head: Header) -> Contents {
 
   contents.damage.push(:no_end)
   contents
+}
+
+spec fn is_reported(reports: [Damage], offset: Int) -> Bool {
+  any damage in reports {
+    damage is :skipped(start, end, _) | :after_end(start, end) and start <= offset < end
+  }
+}
+
+spec fn is_justified(damage: Damage, log: [u8], head: Header) -> Bool {
+  match damage {
+    :skipped(start, end, _) => start < end <= log.size and layout.is_unusable(log, head, start, end)
+    :overlap(start) => records.is_intact(log, start, head.checksum)
+    :after_end(start, end) =>
+      start < end and end == log.size and layout.record_at(log, head, start - 7) is some(:end)
+    :no_end => not layout.has_end(log, head, layout.starts(log, head))
+    :disputed(_, _) => false
+  }
 }
