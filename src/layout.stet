@@ -1,7 +1,7 @@
 // What a whole log holds according to FORMAT.md. Only claims use this, so it's slow and plain.
 import ./header { Header }
 import ./records { Record, is_intact, record_end }
-import ./series { Reading }
+import ./series { Reading, is_disputed }
 import ./timeline { Event }
 
 // The record that starts here, if it's intact and breaks no rule.
@@ -30,6 +30,12 @@ pub spec fn search_start(log: [u8], head: Header, end: Int) -> Int {
   if end >= log.size or is_intact(log, end, head.checksum) { end } else { end - 4 }
 }
 
+pub spec fn events(log: [u8], head: Header) -> [Event] { events_at(log, head, starts(log, head)) }
+
+pub spec fn readings(log: [u8], head: Header, probe: Int) -> [Reading] {
+  readings_at(log, head, starts(log, head), probe)
+}
+
 pub spec fn events_at(log: [u8], head: Header, positions: [Int]) -> [Event] {
   positions.filter_map(start => event_in(record_at(log, head, start)))
 }
@@ -44,6 +50,16 @@ spec fn event_in(record: Record?) -> Event? {
 
 spec fn reading_in(record: Record?, probe: Int) -> Reading? {
   if record is some(:reading(number, reading)) and number == probe { reading } else { none }
+}
+
+// Whether the log has no damage of any kind.
+pub spec fn is_sound(log: [u8], head: Header) -> Bool {
+  is_sound_from(log, head, head.size)
+    and every probe in 0..head.probe_names.size { all_agree(readings(log, head, probe)) }
+}
+
+pub spec fn all_agree(logged: [Reading]) -> Bool {
+  every reading in logged { not is_disputed(reading, logged) }
 }
 
 // Whether there's nothing but valid records from here on, of which the last is the end record.

@@ -2,7 +2,7 @@
 import ./header { Header }
 import ./layout
 import ./records
-import ./series { Reading, Series }
+import ./series { Reading, Series, is_disputed }
 import ./timeline { Event }
 import ./units { Time, seconds_text }
 
@@ -33,17 +33,63 @@ fn byte_range_text(start: Size, end: Size) -> Text {
 }
 
 pub fn read(log: [u8]) -> Roast fails header.Problem {
+  claim succeeds == (header.read(log) succeeds)
+  claim if succeeds and header.read(log) returns head { has_what_was_logged(result, log, head) }
+  claim if succeeds and header.read(log) returns head {
+    reports_all_losses(result.damage, log, head)
+  }
+
+  claim if succeeds and header.read(log) returns head {
+    result.damage.is_empty() == layout.is_sound(log, head)
+  }
+
   head = header.read(log)
   Contents { readings, events, damage: record_damage } = take read_records(log, head)
 
   var probes = List<Probe>(), damage = record_damage
   for number, name in head.probe_names {
+    invariant probes.map(probe => probe.name) == head.probe_names[..number]
+    invariant every i, probe in probes { has_undisputed(probe.series, readings[i]) }
+    invariant reports_unused_bytes(damage, log, head)
+    invariant every i in 0..number { reports_disputes(damage, head.probe_names[i], readings[i]) }
+    invariant damage.is_empty()
+      == (layout.is_sound_from(log, head, head.size)
+        and every i in 0..number { layout.all_agree(readings[i]) })
+
     (series, disputed_times) = Series.from_readings(readings[number])
     probes.push(Probe { name, series })
     for time in disputed_times { damage.push(:disputed(name, time)) }
   }
 
   Roast { probes, events, damage }
+}
+
+// Whether it has the log's events, and under each probe's name just that probe's undisputed
+// readings.
+pub spec fn has_what_was_logged(roast: Roast, log: [u8], head: Header) -> Bool {
+  roast.events == layout.events(log, head)
+    and roast.probes.map(probe => probe.name) == head.probe_names
+    and every number, probe in roast.probes {
+      has_undisputed(probe.series, layout.readings(log, head, number))
+    }
+}
+
+spec fn has_undisputed(kept: Series, logged: [Reading]) -> Bool {
+  every reading: Reading {
+    kept.readings.has(reading) == (logged.has(reading) and not is_disputed(reading, logged))
+  }
+}
+
+spec fn reports_all_losses(reports: [Damage], log: [u8], head: Header) -> Bool {
+  reports_unused_bytes(reports, log, head) and every number, name in head.probe_names {
+    reports_disputes(reports, name, layout.readings(log, head, number))
+  }
+}
+
+spec fn reports_disputes(reports: [Damage], probe_name: Text, logged: [Reading]) -> Bool {
+  every reading in logged {
+    if is_disputed(reading, logged) { reports.has(:disputed(probe_name, reading.time)) }
+  }
 }
 
 // The time of the latest reading or event, if there is any.
@@ -61,16 +107,10 @@ fn read_records(log: [u8], head: Header) -> Contents {
   claim result.readings.size == head.probe_names.size
 
   // The readings and events are those of the log's intact records: all of them, and no others.
-  claim result.events == layout.events_at(log, head, layout.starts(log, head))
-  claim every probe, readings in result.readings {
-    readings == layout.readings_at(log, head, layout.starts(log, head), probe)
-  }
+  claim result.events == layout.events(log, head)
+  claim every probe, readings in result.readings { readings == layout.readings(log, head, probe) }
 
-  // Each byte that isn't used is reported as skipped.
-  claim every offset in head.size..log.size {
-    layout.is_used(log, head, layout.starts(log, head), offset)
-      or is_reported(result.damage, offset)
-  }
+  claim reports_unused_bytes(result.damage, log, head)
 
   // There's a report exactly when the log isn't sound, and nothing good is said to be skipped.
   claim result.damage.is_empty() == layout.is_sound_from(log, head, head.size)
@@ -134,6 +174,13 @@ fn read_records(log: [u8], head: Header) -> Contents {
 
   contents.damage.push(:no_end)
   contents
+}
+
+// Whether each byte after the header is either part of a valid record, or reported as skipped.
+spec fn reports_unused_bytes(reports: [Damage], log: [u8], head: Header) -> Bool {
+  every offset in head.size..log.size {
+    layout.is_used(log, head, layout.starts(log, head), offset) or is_reported(reports, offset)
+  }
 }
 
 spec fn is_reported(reports: [Damage], offset: Int) -> Bool {

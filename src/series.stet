@@ -68,7 +68,7 @@ pub fn Series.from_readings(readings: [Reading]) -> (Series, List<Time>) {
   (Series { readings: kept }, disputed)
 }
 
-spec fn is_disputed(reading: Reading, readings: [Reading]) -> Bool {
+pub spec fn is_disputed(reading: Reading, readings: [Reading]) -> Bool {
   readings.any(other => other.time == reading.time and other.temperature != reading.temperature)
 }
 
