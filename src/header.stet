@@ -33,6 +33,7 @@ Problem is Shown {
 
 pub fn read(log: [u8]) -> Header fails Problem {
   claim if succeeds { 18 <= result.size <= log.size }
+  claim if succeeds { is_header_of(result, log) }
 
   // Every probe has a valid name of its own.
   claim if succeeds {
@@ -47,7 +48,9 @@ pub fn read(log: [u8]) -> Header fails Problem {
   if checksum != crc.crc32(0, log[..checked_size]) { fail :bad_checksum }
 
   var probe_names = List<Text>()
-  for raw_name in raw_names {
+  for number, raw_name in raw_names {
+    invariant probe_names.map(name => name.bytes) == raw_names[..number]
+
     name = names.read(raw_name) else fail :bad_name
     if probe_names.has(name) { fail :same_names }
     probe_names.push(name)
@@ -56,8 +59,33 @@ pub fn read(log: [u8]) -> Header fails Problem {
   Header { probe_names, checksum, size: checked_size + 4 }
 }
 
+// Whether the log begins with this header, laid out as FORMAT.md says.
+spec fn is_header_of(head: Header, log: [u8]) -> Bool {
+  18 <= head.size <= log.size
+    and log[..8] == "ROASTLOG".bytes
+    and log[8] == 1
+    and log[13] == head.probe_names.size
+    and head.probe_names.all(name => name.size <= 255)
+    and log[14..head.size - 4] == with_sizes(head.probe_names.map(name => name.bytes))
+    and log.le32(head.size - 4) == head.checksum
+    and crc.crc32(0, log[..head.size - 4]) == head.checksum
+}
+
+spec fn with_sizes(raw_names: [[u8]]) -> [u8] {
+  raw_names.flat_map(name => [u8(name.size % 256)] + name)
+}
+
 // Returns the bytes of each probe's name, and the position of the checksum.
 fn read_fields(log: [u8]) -> (List<[u8]>, Size) {
+  claim if succeeds {
+    (raw_names, end) = result
+    14 <= end <= log.size
+      and log[8] == 1
+      and log[13] == raw_names.size
+      and raw_names.all(name => name.size <= 255)
+      and log[14..end] == with_sizes(raw_names)
+  }
+
   var fields = cursor.new(log)
   _ = fields.bytes(magic.size)
   version = fields.u8()
@@ -66,6 +94,9 @@ fn read_fields(log: [u8]) -> (List<[u8]>, Size) {
 
   var raw_names = List<[u8]>()
   for _ in 0..fields.u8() {
+    invariant 14 <= fields.position() <= log.size
+      and log[14..fields.position()] == with_sizes(raw_names)
+
     size = fields.u8()
     raw_names.push(fields.bytes(size))
   }

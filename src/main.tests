@@ -119,6 +119,26 @@ test "a log that can't be read leaves the output file alone" with scenarios {
   })
 }
 
+test "each fault in a header has its own message" with scenarios {
+  with_tool(() => {
+    write_file("log", "ROASTLOG\u{2}")
+    expect run_command("log")
+      == refusal("log: it's a version 2 log, and only version 1 can be read")
+
+    var bytes = short_log()
+    bytes[9] ^= 1  // This is in the batch number.
+    write_file("log", bytes)
+    expect run_command("log") == refusal("log: its header is damaged: the checksum doesn't match")
+
+    write_file("log", Logger(["\u{1b}[2J"]).bytes)
+    expect run_command("log")
+      == refusal("log: a probe's name is empty, isn't UTF-8 or has a control character")
+
+    write_file("log", Logger(["bean", "bean"]).bytes)
+    expect run_command("log") == refusal("log: two probes have the same name")
+  })
+}
+
 test "the CSV can't replace the log" with scenarios {
   with_tool(() => {
     expect run_command("log -o ./log") == refusal("--out is the log itself")
