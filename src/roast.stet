@@ -94,8 +94,23 @@ spec fn reports_disputes(reports: [Damage], probe_name: Text, logged: [Reading])
 
 // The time of the latest reading or event, if there is any.
 pub fn Roast.last_time(self) -> Time? {
+  claim (result is none) == @is_empty()
+  claim if result is some(time) { @ends_at(time) }
+
   reading_times = @probes.filter_map(probe => probe.series.readings.last()?.time)
   (reading_times + @events.map(event => event.time)).max()
+}
+
+pub spec fn Roast.is_empty(self) -> Bool {
+  @events.is_empty() and @probes.all(probe => probe.series.readings.is_empty())
+}
+
+pub spec fn Roast.ends_at(self, end: Time) -> Bool { @reaches(end) and not @reaches(end + 1) }
+
+// Whether there's a reading or an event at this time or later.
+spec fn Roast.reaches(self, time: Int) -> Bool {
+  @events.any(event => event.time >= time)
+    or @probes.any(probe => probe.series.readings.any(reading => reading.time >= time))
 }
 
 // What the records hold, in the file's order. There's a list of readings for each probe.

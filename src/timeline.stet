@@ -9,12 +9,12 @@ pub data Row { time: Time, is_regular: Bool, event: Event? }
 pub type Spacing = Span where it >= 1
 
 pub type Timeline {
-  events: List<Event>,
-  spacing: Spacing,
-  end: Time,
+  pub readonly events: List<Event>,
+  pub readonly spacing: Spacing,
+  pub readonly end: Time,
   events_given: Size = 0,
   regular_given: Size = 0,
-  given: ProofOnly<List<Row>> = proof_only([]),
+  pub readonly given: ProofOnly<List<Row>> = proof_only([]),
 }
   claim @events.sorted((a, b) => a.time < b.time)
 
@@ -33,8 +33,28 @@ pub type Timeline {
   claim @given.sorted((a, b) => a.time < b.time)
   claim every row in @given {
     (@events_given == @events.size or row.time <= @events[@events_given].time)
-      and (@regular_given * @spacing > @end or row.time <= @regular_given * @spacing)
+      and (@regular_given * @spacing > @end or row.time < @regular_given * @spacing)
   }
+
+  // An event at a regular time shares that row, and doesn't leave an empty one beside it.
+  claim every row in @given {
+    row.event is not none or @events.all(event => event.time != row.time)
+  }
+
+// Whether these are the rows that the CSV has to have.
+pub spec fn is_complete(rows: [Row], events: [Event], spacing: Spacing, end: Time) -> Bool {
+  is_permutation(rows.filter_map(row => row.event), events)
+    and rows.sorted((a, b) => a.time < b.time)
+    and regular_times(rows).size == end / spacing + 1
+    and (every i, time in regular_times(rows) { time == i * spacing })
+    and every row in rows {
+      if row.event is some(event) {
+        row.time == event.time
+      } else {
+        row.is_regular and events.all(event => event.time != row.time)
+      }
+    }
+}
 
 spec fn regular_times(rows: [Row]) -> [Time] {
   rows.filter(row => row.is_regular).map(row => row.time)
@@ -61,6 +81,8 @@ pub Timeline is Iterator {
     claim if result is none {
       @events_given == @events.size and @regular_given * @spacing > @end
     }
+
+    claim if result is none { is_complete(@given, @events, @spacing, @end) }
 
     event = @events.get(@events_given)
     row = match (@next_regular_time(), event) {
