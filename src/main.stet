@@ -7,6 +7,9 @@ import system
 import ./roast
 import ./sheet
 
+claim never uses files except [files.read, io.save_or_print]
+claim never uses io.save_or_print except [convert]
+
 // Converts a binary roast log to CSV, with every probe on one timeline.
 data Options {
   log: cli.File,
@@ -40,6 +43,34 @@ fn report(outcome: Outcome, message: Str) -> Outcome {
 }
 
 fn convert(options: Options) -> Outcome {
+  // Nothing is saved until the system has said that the file isn't the log.
+  claim before io.save_or_print(target, _) {
+    if target is some(file) { io.is_same_file(options.log.path(), file) returned false }
+  }
+
+  // What's converted is the log that the user named.
+  claim before roast.read(given) {
+    any io.read(path, _) returned contents { path == options.log.path() and contents == given }
+  }
+
+  // The spacing is exact, and a silence of whole milliseconds is bridged just if the user allows
+  // it.
+  claim before sheet.write(given, spacing, max_gap, _) {
+    (last roast.read returned found and identical(found, given))
+      and spacing * 1000 == options.every.micros()
+      and max_gap * 1000 <= options.max_gap.micros() < (max_gap + 1) * 1000
+  }
+
+  // Each piece of damage gets a report before the CSV is begun, and decides the outcome.
+  claim before io.save_or_print(_, _) {
+    last roast.read returned found and report.calls.size == found.damage.size
+  }
+
+  claim (result is :converted | :damaged) == (io.save_or_print returned _)
+  claim if result is :converted | :damaged {
+    last roast.read returned found and found.damage.is_empty() == (result is :converted)
+  }
+
   log = options.log.path()
   out = options.out?.path()
   bytes = io.read(log) catch e { return report(:bad_input, "{e}") }
@@ -52,7 +83,9 @@ fn convert(options: Options) -> Outcome {
 
   // Damage is reported first, so that it's still seen if the output is cut off, as by `head`.
   var outcome = Outcome.converted
-  for damage in batch.damage {
+  for reported, damage in batch.damage {
+    invariant outcome == if reported == 0 { Outcome.converted } else { Outcome.damaged }
+
     outcome = report(:damaged, "{options.log.text()}: {damage.message()}")
   }
 

@@ -65,3 +65,6 @@ expect_text out '535.270,event,first crack,195.0,interpolated,'
 ln -s tiny.roast link
 expect_exit 2 "$PROGRAM" tiny.roast --out link
 cmp tiny.roast "$samples/tiny.roast"
+ln tiny.roast second_name
+expect_exit 2 "$PROGRAM" tiny.roast --out second_name
+cmp second_name "$samples/tiny.roast"
