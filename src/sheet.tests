@@ -1,8 +1,8 @@
 import ./logger { Logger }
 
-fn convert(logger: Logger, spacing: Spacing, max_gap: Span) -> Text {
+fn convert(log: [u8], spacing: Spacing, max_gap: Span) -> Text {
   var output = List<u8>()
-  write(roast.read(logger.bytes), spacing, max_gap, line => output.extend(line))
+  write(roast.read(log), spacing, max_gap, line => output.extend(line))
   output.into_text() else panic("the CSV is UTF-8")
 }
 
@@ -17,7 +17,7 @@ test "probes with different rates share one timeline" {
   logger.event(1234, "first crack")
   logger.event(5000, "drop")
 
-  expect convert(logger, 1000, 2000) == """
+  expect convert(logger.bytes, 1000, 2000) == """
     time_s,row,event,bean_c,bean_source,exhaust_c,exhaust_source
     0.000,regular,,190.0,measured,,
     1.000,regular,,191.0,measured,221.0,interpolated
@@ -31,14 +31,14 @@ test "probes with different rates share one timeline" {
 }
 
 test "a log with no readings or events has only headings" {
-  expect convert(Logger(["bean"]), 1000, 1000) == "time_s,row,event,bean_c,bean_source\n"
+  expect convert(Logger(["bean"]).bytes, 1000, 1000) == "time_s,row,event,bean_c,bean_source\n"
 }
 
 test "names and labels can't break a row or run as a formula" {
   var logger = Logger(["drum, rear", "=1+1"])
   logger.event(0, `gas "low", fan 3`)
   logger.event(0, "=2+2")
-  expect csv.rows(convert(logger, 1000, 1000), ',') == [
+  expect csv.rows(convert(logger.bytes, 1000, 1000), ',') == [
     ["time_s", "row", "event", "drum, rear_c", "drum, rear_source", "'=1+1_c", "'=1+1_source"],
     ["0.000", "regular", `gas "low", fan 3`, "", "", "", ""],
     ["0.000", "event", "'=2+2", "", "", "", ""],
@@ -103,5 +103,141 @@ test "matches a simple model" (entries: List<Entry>, spacing: SmallSpan, max_gap
     }
   }
 
-  expect csv.rows(convert(logger, spacing, max_gap), ',') == expected
+  expect csv.rows(convert(logger.bytes, spacing, max_gap), ',') == expected
+}
+
+// A time or a span is so many ticks and a nudge, so things still coincide, or miss by 1 ms, at
+// every scale. 24 of the longest ticks and the largest nudge make the latest time that a log can
+// hold.
+table Tick    | ms: Int {
+  millisecond | 1
+  second      | 1000
+  minute      | 60_000
+  longest     | 178_956_970
+}
+
+table Nudge | ms: Int {
+  zero      | 0
+  smallest  | 1
+  largest   | 15
+}
+
+table LabelPart | text: Str {
+  word          | "first crack"
+  comma         | ","
+  quote         | "\""
+  apostrophe    | "'"
+  space         | " "
+  formula       | "=1+1"
+  minus         | "-"
+  accent        | "é"
+  emoji         | "🔥"
+}
+
+type Label = List<LabelPart> where 1 <= it.size <= 4
+type ProbeNumber = u8 where it < 3
+type Content = reading(ProbeNumber, Tenths) | event(Label)
+
+// What happens to a record on its way into the file.
+type Fault = flipped(place: u8, Bit) | cut_off(place: u8) | blanked | other_batch | unknown_kind
+type Bit = Int where 0 <= it < 8
+
+data Logged { ticks: SmallTime, nudge: Nudge, content: Content, fault: Fault? }
+
+fn Logged.time(self, tick: Tick) -> Int { Int(@ticks) * tick.ms + @nudge.ms }
+
+fn three_probes(batch_number: u32 = 7) -> Logger { Logger(["a", "b, rear", "é"], batch_number) }
+
+fn Logged.bytes(self, tick: Tick) -> List<u8> {
+  var logger = if @fault is some(:other_batch) { three_probes(8) } else { three_probes() }
+  start = logger.bytes.size
+  time = u32(@time(tick))
+  match @content {
+    _ if @fault is some(:unknown_kind) => logger.record('Q', time.le_bytes())
+    :reading(probe, tenths) => logger.reading(time, probe, tenths)
+    :event(label) => logger.event(time, label_text(label))
+  }
+
+  var bytes = copy logger.bytes[start..]
+  match @fault {
+    some(:flipped(place, bit)) => bytes[Int(place) % bytes.size] ^= u8(1) << bit
+    some(:cut_off(place)) => bytes.truncate(1 + Int(place) % (bytes.size - 1))
+    some(:blanked) => bytes = List.filled(bytes.size, 0)
+    some(:other_batch) | some(:unknown_kind) | none => {}
+  }
+
+  bytes
+}
+
+fn label_text(label: Label) -> Text { label.map(part => part.text).join("") }
+
+fn disagree(a: Logged, b: Logged, tick: Tick) -> Bool {
+  (:reading(a_probe, a_tenths), :reading(b_probe, b_tenths)) =
+    (a.content, b.content) else return false
+  a_probe == b_probe and a.time(tick) == b.time(tick) and a_tenths != b_tenths
+}
+
+// The rows below the headings, worked out from the records that survived.
+fn model_rows(kept: [Logged], tick: Tick, spacing: Int, max_gap: Int) -> List<List<Text>> {
+  var events = List<(Int, Text)>(), logged = List.filled(3, List<(Int, Int)>())
+  for record in kept {
+    match record.content {
+      :reading(probe, tenths) => logged[probe].push((record.time(tick), tenths))
+      :event(label) => events.push((record.time(tick), label_text(label)))
+    }
+  }
+
+  var times = events.map(event => event.0), rows = List<List<Text>>()
+  measured_times = kept
+    .map(record => record.time(tick))
+    .filter(time => logged.any(probe => model_cells(probe, time, 0)[1] != ""))
+  end = (times + measured_times).max() else return []
+  for number in 0..=end / spacing { times.push(number * spacing) }
+
+  for time in Set.of(times).keys().sorted() {
+    var labels = events.filter(event => event.0 == time).map(event => event.1)
+    if labels.is_empty() { labels.push("") }
+    for index, label in labels {
+      kind = if time % spacing == 0 and index == 0 { "regular" } else { "event" }
+      first_cells: List<Text> = ["{time / 1000}.{(time % 1000).zero_pad(3)}", kind, label]
+      rows.push(first_cells + logged.flat_map(probe => model_cells(probe, time, max_gap)))
+    }
+  }
+
+  rows
+}
+
+test "matches the model at any scale, with awkward labels and damaged bytes" (
+  records: List<Logged>,
+  step: (SmallSpan, Nudge),
+  gap: (SmallTime, Nudge),
+) {
+  tick = each(Tick.all)
+  spacing = step.0 * tick.ms + step.1.ms
+  max_gap = Int(gap.0) * tick.ms + gap.1.ms
+
+  var empty = three_probes()
+  var bytes = copy empty.bytes, starts = List<Int>()
+  for record in records {
+    starts.push(bytes.size)
+    bytes.extend(record.bytes(tick))
+  }
+
+  empty.end()
+  bytes.extend(empty.bytes.last_items(7))
+
+  // A record that's cut off still survives if the bytes that follow are the ones that it lost.
+  var kept = List<Logged>()
+  for i, record in records {
+    if bytes[starts[i]..].starts_with(Logged { ..record, fault: none }.bytes(tick)) {
+      kept.push(record)
+    }
+  }
+
+  rows = csv.rows(convert(bytes, spacing, max_gap), ',')
+  expect rows[1..].map(row => row.map(cell => csv.unescape_formula(cell)))
+    == model_rows(kept, tick, spacing, max_gap)
+
+  is_sound = records.all(a => a.fault is none and not records.any(b => disagree(a, b, tick)))
+  expect roast.read(bytes).damage.is_empty() == is_sound
 }
