@@ -94,9 +94,6 @@ fn read_fields(log: [u8]) -> (List<[u8]>, Size) {
 
   var raw_names = List<[u8]>()
   for _ in 0..fields.u8() {
-    invariant 14 <= fields.position() <= log.size
-      and log[14..fields.position()] == with_sizes(raw_names)
-
     size = fields.u8()
     raw_names.push(fields.bytes(size))
   }

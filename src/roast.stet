@@ -135,7 +135,7 @@ fn read_records(log: [u8], head: Header) -> Contents {
   probe_count = head.probe_names.size
   var contents = Contents { readings: List.filled(probe_count, List<Reading>()) }
   var position = head.size
-  spec var done: List<Int> = []
+  spec var done: List<Int> = []  // Where the intact records so far start.
   while position < log.size {
     invariant layout.starts(log, head)
       == done + layout.starts_from(log, head, layout.search_start(log, head, position))
