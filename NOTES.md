@@ -17,9 +17,10 @@
 - Estimates are rounded to a tenth of a degree, and a tie goes to the warmer one.
 - A reading that falls between rows gets no row of its own. It only feeds the estimates around it.
 - A reading that's lost to damage counts as silence, so it's bridged like any other if the gap is short enough.
+- Readings that are left out because they disagree don't make the timeline longer.
 - Events at the same time keep the log's order.
 - A log with no readings or events gives only the headings.
 - The CSV is UTF-8 with LF line endings and no byte-order mark.
-- A label or a probe's name that a spreadsheet would run as a formula gets a `'` in front. In a row that has such a label or a negative temperature, every cell may be quoted.
+- A label or a probe's name that a spreadsheet would run as a formula gets a `'` in front, and so does such a part after a comma or a semicolon inside it. In a row that has such a label or a negative temperature, every cell may be quoted.
 - Damage is reported before the CSV is written. A damaged stretch gets one line, with the problem that was found at its start.
 - The whole log is held in memory, and the CSV isn't.

@@ -50,20 +50,39 @@ Build it with `stet build`, which writes tmp/main.
 
 ## What's proved and what's tested
 
-Proved, for every input:
+Proved of reading a log, for every input:
 
-- In a row's cells, a temperature is marked `measured` exactly when the probe has that reading at that time. Any other temperature is marked `interpolated`.
-- An estimate is made exactly when the time is between two neighboring readings that are at most the allowed gap apart. It's within 0.05 °C of the line between them.
-- Putting a probe's readings in order invents none, and loses only those that disagree with another at the same time.
-- The timeline has each event once, at its exact time, and a regular row at every multiple of the spacing up to its end. Time never runs backward.
-- A record is accepted for decoding exactly when it's whole and its checksum matches, and the search that follows damage stops at the first such record.
+- A header is only accepted if it's laid out as FORMAT.md says, with a matching checksum and a different name for each probe.
+- A name or a label is accepted exactly when it's UTF-8, isn't empty and has no control character.
+- The events and each probe's readings are those of the log's intact, valid records, with each record's own probe, time and value. The only ones left out are readings that disagree with another at the same time.
+- An intact record is only passed over if it follows the end record, or starts inside another intact one.
+- Every byte after the header is part of a valid record, or is listed as skipped. Every disagreement is listed too. The list of damage is empty exactly when the log is sound.
 - No bytes can crash the code that reads a header or a record, or keep the loop over the records from ending.
+
+Proved of the rows:
+
+- They have each event once, at its exact time, and a regular row at every multiple of the spacing up to the last reading or event that was kept. An event at a regular time leaves no row without an event at that time. Time never runs backward.
+- A temperature is marked `measured` exactly when the probe has that reading at that time. Any other temperature is marked `interpolated`.
+- An estimate is made exactly when the time is between two neighboring readings that are at most the allowed gap apart. It's the tenth of a degree that's nearest to the line between them.
+- Unless writing fails, the CSV library is given the headings and then every row's cells, once and in order. Numbers are written exactly, and each probe's cells are under its own name.
+
+Proved of the command, for whatever options were parsed:
+
+- It converts the log that was named, at exactly that spacing, and bridges just the silences that `--max-gap` allows.
+- It makes as many reports as there are pieces of damage before it begins the CSV, and counts a finished run as clean exactly when there are none.
+
+Where the proofs stop:
+
+- "Intact" means that the checksum matches. Damage that happens to keep a CRC-32 right, or that removes whole records, can't be seen.
+- The claims restate FORMAT.md, mostly in src/layout.stet and at the end of src/records.stet. That they say the same is tested with two separate writers.
+- They rely on the claims of Stet's own libraries. Apart from the header and record readers, they're about runs that don't crash.
 
 Only tested:
 
-- Decoding a record's fields, passing each reading to its probe, finding where the timeline ends, and reporting damage.
-- That an event at a regular time shares that row, and the `row` column.
-- Writing numbers as text, and the rows as CSV. The whole conversion is compared with a simple model on generated logs.
-- The options, the exit codes, and that the output file is never left half written.
+- That every valid header is accepted.
+- The wording of a report, and the cause that it gives.
+- That events at one time keep the log's order, and that the first of them gets the regular row.
+- The first three headings, quoting the cells, and passing the text on to the output. The whole conversion is compared with a simple model on generated logs, with times up to the latest possible, awkward labels and damaged bytes.
+- Parsing the options, their defaults, the exit codes' numbers, and that the output file is never left half written.
 
-That `--out` isn't the log is checked on every run, and the program can't write any other file.
+That `--out` isn't the log is checked on every run. It's proved that nothing is saved until that check has passed, and the program can't write any other file. It doesn't check where the shell sends standard output, so `>> LOG` would add to the log.
