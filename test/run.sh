@@ -68,3 +68,26 @@ cmp tiny.roast "$samples/tiny.roast"
 ln tiny.roast second_name
 expect_exit 2 "$PROGRAM" tiny.roast --out second_name
 cmp second_name "$samples/tiny.roast"
+
+# Nor can the CSV or a report be printed into it. The shell that opens the log doesn't empty it.
+expect_spared() {
+  cp damaged.roast log
+  expect_exit "$1" sh -c "\"\$PROGRAM\" log $2"
+  cmp log damaged.roast || { echo "log $2: the log was changed"; exit 1; }
+}
+
+for redirection in '>> log' '1<> log'; do
+  expect_spared 2 "$redirection"
+  echo 'roastcsv: standard output is the log itself' | diff - err
+done
+
+# If standard error is the log, even the refusal can't be printed.
+for redirection in '2>> log' '2<> log' '>> log 2>&1' '--out log 2>> log' '--out new.csv 2>> log'; do
+  expect_spared 2 "$redirection"
+  cat out err | diff /dev/null -
+done
+test ! -e new.csv
+
+# With --out, nothing goes to standard output, so it doesn't matter where that leads.
+expect_spared 1 '--out new.csv >> log'
+expect_text new.csv '535.270,event,first crack,195.0,interpolated,'
