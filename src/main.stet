@@ -7,8 +7,14 @@ import system
 import ./roast
 import ./sheet
 
+// Apart from the help and mistakes in the options, all output goes through `convert`, whose claims
+// keep it out of the log.
 claim never uses files except [files.read, io.save_or_print]
+claim never uses Stdout except [io.save_or_print, cli.read, cli.report]
+claim never uses Console except [io.save_or_print, cli.read, cli.report]
+claim never uses Log except [report, cli.report]
 claim never uses io.save_or_print except [convert]
+claim never uses report except [convert]
 
 // Converts a binary roast log to CSV, with every probe on one timeline.
 data Options {
@@ -43,9 +49,20 @@ fn report(outcome: Outcome, message: Str) -> Outcome {
 }
 
 fn convert(options: Options) -> Outcome {
-  // Nothing is saved until the system has said that the file isn't the log.
+  // The CSV goes nowhere until the system has said that it won't change the log.
   claim before io.save_or_print(target, _) {
-    if target is some(file) { io.is_same_file(options.log.path(), file) returned false }
+    if target is some(file) {
+      io.is_same_file(options.log.path(), file) returned false
+    } else {
+      is_known_to_spare(options.log.path(), standard_output())
+    }
+  }
+
+  // Nor does a message, unless the system was asked and couldn't say.
+  claim before report(_, _) {
+    is_known_to_spare(options.log.path(), standard_error())
+      or io.is_same_file(options.log.path(), standard_error()) failed
+      or io.stat(options.log.path()) failed
   }
 
   // What's converted is the log that the user named.
@@ -96,6 +113,17 @@ fn convert(options: Options) -> Outcome {
   }
 
   outcome
+}
+
+fn standard_output() -> Path { "/dev/stdout" }
+fn standard_error() -> Path { "/dev/stderr" }
+
+// Whether the system has said that the stream isn't the log, or that the log is a socket or a
+// terminal, which doesn't store what's written to it.
+spec fn is_known_to_spare(log: Path, stream: Path) -> Bool {
+  io.is_same_file(log, stream) returned false or any io.stat(path) returned found {
+    path == log and found?.kind is some(:socket | :char_device)
+  }
 }
 
 fn main() -> u8 {
