@@ -23,4 +23,5 @@
 - The CSV is UTF-8 with LF line endings and no byte-order mark.
 - A label or a probe's name that a spreadsheet would run as a formula gets a `'` in front, and so does such a part after a comma or a semicolon inside it. In a row that has such a label or a negative temperature, every cell may be quoted.
 - Damage is reported before the CSV is written. A damaged stretch gets one line, with the problem that was found at its start.
+- If standard error is redirected to the log, the command exits with 2 and says nothing, since a message would change the log.
 - The whole log is held in memory, and the CSV isn't.

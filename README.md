@@ -27,7 +27,7 @@ Build it with `stet build`, which writes tmp/main.
 |-|-|
 | 0 | The log was converted |
 | 1 | The log is damaged. What's intact was converted, and standard error lists the rest |
-| 2 | Nothing was converted: an option is wrong, or the log or its header can't be read |
+| 2 | Nothing was converted: an option is wrong, the log or its header can't be read, or output would go into the log |
 | 3 | The CSV couldn't be written |
 
 ## The columns
@@ -85,4 +85,4 @@ Only tested:
 - The first three headings, quoting the cells, and passing the text on to the output. The whole conversion is compared with a simple model on generated logs, with times up to the latest possible, awkward labels and damaged bytes.
 - Parsing the options, their defaults, the exit codes' numbers, and that the output file is never left half written.
 
-That `--out` isn't the log is checked on every run. It's proved that nothing is saved until that check has passed, and the program can't write any other file. It doesn't check where the shell sends standard output, so `>> LOG` would add to the log.
+That neither the CSV nor a message would go into the log is checked on every run. It's proved that no CSV is written until its check has passed, and no message unless its check passed or the system couldn't answer. The program can't write anywhere else. Two things happen too early to be checked: `> LOG` makes the shell empty the log, and the help or a mistake in the options is printed wherever the shell sends it.

@@ -90,12 +90,22 @@ fn convert(options: Options) -> Outcome {
 
   log = options.log.path()
   out = options.out?.path()
-  bytes = io.read(log) catch e { return report(:bad_input, "{e}") }
+
+  // If standard error is the log, even saying so would change it.
+  is_muted = prints_into(log, standard_error()) catch e { return report(:bad_input, "{e}") }
+  if is_muted { return :bad_input }
+
   if out is some(file) {
     is_log = io.is_same_file(log, file) catch e { return report(:not_written, "{e}") }
     if is_log { return report(:bad_input, "--out is the log itself") }
+  } else {
+    is_log = prints_into(log, standard_output()) catch e { return report(:not_written, "{e}") }
+    if is_log {
+      return report(:bad_input, "standard output is the log itself")
+    }
   }
 
+  bytes = io.read(log) catch e { return report(:bad_input, "{e}") }
   batch = roast.read(bytes) catch e { return report(:bad_input, "{options.log.text()}: {e}") }
 
   // Damage is reported first, so that it's still seen if the output is cut off, as by `head`.
@@ -117,6 +127,12 @@ fn convert(options: Options) -> Outcome {
 
 fn standard_output() -> Path { "/dev/stdout" }
 fn standard_error() -> Path { "/dev/stderr" }
+
+// Printing doesn't change a socket or a terminal, so one that's named as the log still gets
+// messages.
+fn prints_into(log: Path, stream: Path) -> Bool {
+  io.is_same_file(log, stream) and io.stat(log)?.kind is not some(:socket | :char_device)
+}
 
 // Whether the system has said that the stream isn't the log, or that the log is a socket or a
 // terminal, which doesn't store what's written to it.

@@ -91,3 +91,16 @@ test ! -e new.csv
 # With --out, nothing goes to standard output, so it doesn't matter where that leads.
 expect_spared 1 '--out new.csv >> log'
 expect_text new.csv '535.270,event,first crack,195.0,interpolated,'
+
+# A terminal that's named as the log is standard error too, but still gets its message.
+python3 - > out <<'END'
+import os, pty, subprocess
+user, terminal = pty.openpty()
+os.write(user, b"\x04\x04")  # Ctrl-D
+command = [os.environ["PROGRAM"], "/dev/stdin"]
+run = subprocess.run(command, stdin=terminal, stdout=terminal, stderr=terminal, timeout=60)
+assert run.returncode == 2
+os.close(terminal)
+print(open(user).readline())
+END
+expect_text out "isn't a roast log"
