@@ -52,7 +52,7 @@ Build it with `stet build`, which writes tmp/main.
 
 Proved of reading a log, for every input:
 
-- A header is only accepted if it's laid out as FORMAT.md says, with a matching checksum and a different name for each probe.
+- A header is accepted exactly when it's laid out as FORMAT.md says, with a matching checksum and a different name for each probe.
 - A name or a label is accepted exactly when it's UTF-8, isn't empty and has no control character.
 - The events and each probe's readings are those of the log's intact, valid records, with each record's own probe, time and value. The only ones left out are readings that disagree with another at the same time.
 - An intact record is only passed over if it follows the end record, or starts inside another intact one.
@@ -79,7 +79,6 @@ Where the proofs stop:
 
 Only tested:
 
-- That every valid header is accepted.
 - The wording of a report, and the cause that it gives.
 - That events at one time keep the log's order, and that the first of them gets the regular row.
 - The first three headings, quoting the cells, and passing the text on to the output. The whole conversion is compared with a simple model on generated logs, with times up to the latest possible, awkward labels and damaged bytes.

@@ -42,6 +42,9 @@ pub fn read(log: [u8]) -> Header fails Problem {
     }
   }
 
+  // A good log is never turned away.
+  claim succeeds == has_valid_header(log)
+
   if not log.starts_with(magic) { fail :not_a_log }
   (raw_names, checked_size) = read_fields(log) catch cursor.Error(_) { fail Problem.cut_short }
   checksum = log.le32(checked_size) else fail :cut_short
@@ -75,6 +78,37 @@ spec fn with_sizes(raw_names: [[u8]]) -> [u8] {
   raw_names.flat_map(name => [u8(name.size % 256)] + name)
 }
 
+spec fn has_valid_header(log: [u8]) -> Bool {
+  if log.size < 14 or log[..8] != "ROASTLOG".bytes or log[8] != 1 { return false }
+  end = names_end(log, log[13])
+  end + 4 <= log.size and log.le32(end) == crc.crc32(0, log[..end]) and every probe in 0..log[13] {
+    (name_of(log, probe).utf8() is some(name) and names.is_name(name))
+      and every earlier in 0..probe { name_of(log, earlier) != name_of(log, probe) }
+  }
+}
+
+// The position just after this many probes' names.
+spec fn names_end(log: [u8], count: Int) -> Int {
+  claim result >= 14
+  decreases count
+
+  if count <= 0 { return 14 }
+  start = names_end(log, count - 1)
+  start + 1 + (log.get(start) else 0)
+}
+
+proof fn more_names_end_later(log: [u8], fewer: Int, more: Int) {
+  require 0 <= fewer <= more
+  decreases more
+  claim names_end(log, fewer) <= names_end(log, more)
+
+  if fewer < more { more_names_end_later(log, fewer, more - 1) }
+}
+
+spec fn name_of(log: [u8], probe: Int) -> [u8] {
+  log.slice(names_end(log, probe) + 1, names_end(log, probe + 1)) else []
+}
+
 // Returns the bytes of each probe's name, and the position of the checksum.
 fn read_fields(log: [u8]) -> (List<[u8]>, Size) {
   claim if succeeds {
@@ -84,7 +118,11 @@ fn read_fields(log: [u8]) -> (List<[u8]>, Size) {
       and log[13] == raw_names.size
       and raw_names.all(name => name.size <= 255)
       and log[14..end] == with_sizes(raw_names)
+      and end == names_end(log, log[13])
+      and every probe, name in raw_names { name == name_of(log, probe) }
   }
+
+  claim succeeds == (log.size >= 14 and log[8] == 1 and names_end(log, log[13]) <= log.size)
 
   var fields = cursor.new(log)
   _ = fields.bytes(magic.size)
@@ -93,7 +131,11 @@ fn read_fields(log: [u8]) -> (List<[u8]>, Size) {
   _batch_number = fields.le32()  // Its only job is to give each log its own checksums.
 
   var raw_names = List<[u8]>()
-  for _ in 0..fields.u8() {
+  for probe in 0..fields.u8() {
+    invariant fields.position() == names_end(log, probe)
+    invariant every earlier, name in raw_names { name == name_of(log, earlier) }
+
+    proof more_names_end_later(log, probe + 1, log[13])
     size = fields.u8()
     raw_names.push(fields.bytes(size))
   }

@@ -6,6 +6,11 @@ test "a header lists the probes, and says where the records start" {
     == Header { probe_names: ["bean", "exhaust"], checksum: logger.header_checksum, size: 31 }
 }
 
+test "a header may list no probes, or names that are nearly the same" {
+  expect read(Logger([]).bytes).probe_names == []
+  expect read(Logger(["bean", "Bean", "bean "]).bytes).probe_names == ["bean", "Bean", "bean "]
+}
+
 test "other files and other versions are refused" {
   expect read("") fails :not_a_log
   expect read("time_s,row,event\n") fails :not_a_log
