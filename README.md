@@ -69,7 +69,8 @@ Proved of the rows:
 Proved of the command, for whatever options were parsed:
 
 - It converts the log that was named, at exactly that spacing, and bridges just the silences that `--max-gap` allows.
-- It makes as many reports as there are pieces of damage before it begins the CSV, and counts a finished run as clean exactly when there are none.
+- It makes a report of each piece of damage, in order, before it begins the CSV, and counts a finished run as clean exactly when there are none.
+- It only gives up if the header is refused, a file operation fails, or the check that spares the log finds two paths to be one file. No amount of damage to the records makes it give up.
 
 Where the proofs stop:
 
@@ -79,7 +80,7 @@ Where the proofs stop:
 
 Only tested:
 
-- The wording of a report, and the cause that it gives.
+- The wording of a report, the cause that it gives, and that it's printed.
 - That events at one time keep the log's order, and that the first of them gets the regular row.
 - The first three headings, quoting the cells, and passing the text on to the output. The whole conversion is compared with a simple model on generated logs, with times up to the latest possible, awkward labels and damaged bytes.
 - Parsing the options, their defaults, the exit codes' numbers, and that the output file is never left half written.

@@ -83,9 +83,28 @@ fn convert(options: Options) -> Outcome {
     last roast.read returned found and report.calls.size == found.damage.size
   }
 
+  // The reports are of those pieces, in order.
+  claim before report(outcome, message) {
+    if outcome is :damaged {
+      last roast.read returned found
+        and found.damage.get(report.calls.size) is some(damage)
+        and message.ends_with(damage.message())
+    }
+  }
+
   claim (result is :converted | :damaged) == (io.save_or_print returned _)
   claim if result is :converted | :damaged {
     last roast.read returned found and found.damage.is_empty() == (result is :converted)
+  }
+
+  // However damaged or empty a log is, a run only gives up for a cause that README.md lists.
+  claim if result is :bad_input | :not_written {
+    io.is_same_file returned true
+      or io.is_same_file failed
+      or io.stat failed
+      or io.read failed
+      or roast.read failed
+      or io.save_or_print failed
   }
 
   log = options.log.path()
@@ -117,6 +136,8 @@ fn convert(options: Options) -> Outcome {
   }
 
   io.save_or_print(out, add => {
+    claim if succeeds { sheet.write returned _ and sheet.write.calls.size == 1 }
+
     sheet.write(batch, options.every.ms(), options.max_gap.ms(), add)
   }) catch e {
     return report(:not_written, "couldn't write the CSV: {e}")

@@ -108,6 +108,25 @@ test "damage is reported, and the rest is converted" with scenarios {
   })
 }
 
+test "however much damage there is, each piece is reported and the rest converted" with scenarios {
+  with_tool(() => {
+    var logger = Logger(["bean"]), reports = "", rows = "time_s,row,event,bean_c,bean_source\n"
+    for second in 0..300 {
+      reports.add("roastcsv: log: skipped 7 bytes at offset {logger.bytes.size}: ")
+      reports.add("the record is of an unknown kind\n")
+      logger.record('Q', [])
+      logger.reading(u32(second * 1000), 0, 1900)
+      rows.add("{second}.000,regular,,190.0,measured\n")
+    }
+
+    logger.end()
+    write_file("log", logger.bytes)
+    expect run_command("log") == CommandResult { exit_code: 1, stdout: rows, stderr: reports }
+    expect run_command("log -o csv") == CommandResult { exit_code: 1, stderr: reports }
+    expect read_file("csv") == rows
+  })
+}
+
 test "a log that can't be read leaves the output file alone" with scenarios {
   with_tool(() => {
     write_file("csv", "earlier")
