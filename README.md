@@ -61,7 +61,7 @@ Proved of reading a log, for every input:
 
 Proved of the rows:
 
-- They have each event once, at its exact time, and a regular row at every multiple of the spacing up to the last reading or event that was kept. An event at a regular time leaves no row without an event at that time. Time never runs backward.
+- They have each event once, at its exact time, and a regular row at every multiple of the spacing up to the last reading or event that was kept. An event at a regular time leaves no row without an event at that time. Time never runs backward, and events at one time keep the log's order.
 - A temperature is marked `measured` exactly when the probe has that reading at that time. Any other temperature is marked `interpolated`.
 - An estimate is made exactly when the time is between two neighboring readings that are at most the allowed gap apart. It's the tenth of a degree that's nearest to the line between them.
 - Unless writing fails, the CSV library is given the headings and then every row's cells, once and in order. Numbers are written exactly, and each probe's cells are under its own name.
@@ -81,7 +81,7 @@ Where the proofs stop:
 Only tested:
 
 - The wording of a report, the cause that it gives, and that it's printed.
-- That events at one time keep the log's order, and that the first of them gets the regular row.
+- That the first of the events at a regular time is the one that gets the regular row.
 - The first three headings, quoting the cells, and passing the text on to the output. The whole conversion is compared with a simple model on generated logs, with times up to the latest possible, awkward labels and damaged bytes.
 - Parsing the options, their defaults, the exit codes' numbers, and that the output file is never left half written.
 

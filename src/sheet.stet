@@ -16,6 +16,11 @@ pub fn write<E>(roast: Roast, spacing: Spacing, max_gap: Span, add: fn([u8]) fai
     }
   }
 
+  // "Gas off" and "gas on" in the same millisecond never change places.
+  claim if succeeds and not roast.events.is_empty() {
+    timeline.keeps_logged_order(rows_made().filter_map(row => row.event), roast.events)
+  }
+
   // The CSV writer gets the headings, and then the cells of each of those rows, once and in order.
   claim before csv.Writer.write_row(_, texts) {
     csv.Writer.write_row.calls.size == rows_made().size
@@ -38,6 +43,7 @@ pub fn write<E>(roast: Roast, spacing: Spacing, max_gap: Span, add: fn([u8]) fai
   for row in Timeline(roast.events, spacing, end) {
     invariant _rest.given == rows_made() and _rest.spacing == spacing and _rest.end == end
     invariant is_permutation(_rest.events, roast.events)
+    invariant timeline.keeps_logged_order(_rest.events, roast.events)
     invariant csv.Writer.write_row.calls.size == 1 + rows_made().size
 
     writer.write_row(cells(row, roast.probes, max_gap))

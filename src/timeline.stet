@@ -56,6 +56,11 @@ pub spec fn is_complete(rows: [Row], events: [Event], spacing: Spacing, end: Tim
     }
 }
 
+// Whether these are the logged events, with those that have the same time in the same order.
+pub spec fn keeps_logged_order(events: [Event], logged: [Event]) -> Bool {
+  keeps_ties(events, logged, (a, b) => a.time < b.time)
+}
+
 spec fn regular_times(rows: [Row]) -> [Time] {
   rows.filter(row => row.is_regular).map(row => row.time)
 }
@@ -63,6 +68,7 @@ spec fn regular_times(rows: [Row]) -> [Time] {
 // Takes the events in any order. Those that have the same time stay in the order they were given.
 pub fn Timeline.new(events: [Event], spacing: Spacing, end: Time) -> Timeline {
   claim is_permutation(result.events, events) and result.given == []
+  claim keeps_logged_order(result.events, events)
   claim result.spacing == spacing and result.end == end
 
   var sorted = copy events
