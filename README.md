@@ -56,7 +56,7 @@ Proved of reading a log, for every input:
 - A name or a label is accepted exactly when it's UTF-8, isn't empty and has no control character.
 - The events and each probe's readings are those of the log's intact, valid records, with each record's own probe, time and value. The only ones left out are readings that disagree with another at the same time.
 - An intact record is only passed over if it follows the end record, or starts inside another intact one.
-- Every byte after the header is part of a valid record, or is listed as skipped. Every disagreement is listed too. The list of damage is empty exactly when the log is sound.
+- Every byte after the header is part of a valid record, or is listed as skipped. Every disagreement is listed too. Bytes are only listed if they're unusable or follow the end record, and readings only if they disagree. The list of damage is empty exactly when the log is sound.
 - No bytes can crash the code that reads a header or a record, or keep the loop over the records from ending.
 
 Proved of the rows:

@@ -43,6 +43,11 @@ pub fn read(log: [u8]) -> Roast fails header.Problem {
     result.damage.is_empty() == layout.is_sound(log, head)
   }
 
+  // Nothing good is said to be lost, even in a log that has other damage.
+  claim if succeeds and header.read(log) returns head {
+    every damage in result.damage { is_justified(damage, log, head) }
+  }
+
   head = header.read(log)
   Contents { readings, events, damage: record_damage } = take read_records(log, head)
 
@@ -52,6 +57,7 @@ pub fn read(log: [u8]) -> Roast fails header.Problem {
     invariant every i, probe in probes { has_undisputed(probe.series, readings[i]) }
     invariant reports_unused_bytes(damage, log, head)
     invariant every i in 0..number { reports_disputes(damage, head.probe_names[i], readings[i]) }
+    invariant every listed in damage { is_justified(listed, log, head) }
     invariant damage.is_empty()
       == (layout.is_sound_from(log, head, head.size)
         and every i in 0..number { layout.all_agree(readings[i]) })
@@ -131,6 +137,7 @@ fn read_records(log: [u8], head: Header) -> Contents {
   claim result.damage.is_empty() == layout.is_sound_from(log, head, head.size)
   claim result.damage.has(:no_end) == not layout.has_end(log, head, layout.starts(log, head))
   claim every damage in result.damage { is_justified(damage, log, head) }
+  claim every damage in result.damage { damage is not :disputed(_, _) }
 
   probe_count = head.probe_names.size
   var contents = Contents { readings: List.filled(probe_count, List<Reading>()) }
@@ -211,6 +218,10 @@ spec fn is_justified(damage: Damage, log: [u8], head: Header) -> Bool {
     :after_end(start, end) =>
       start < end and end == log.size and layout.record_at(log, head, start - 7) is some(:end)
     :no_end => not layout.has_end(log, head, layout.starts(log, head))
-    :disputed(_, _) => false
+    :disputed(probe_name, time) => any number, name in head.probe_names {
+      logged = layout.readings(log, head, number)
+      name == probe_name
+        and logged.any(reading => reading.time == time and is_disputed(reading, logged))
+    }
   }
 }
