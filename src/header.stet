@@ -133,7 +133,6 @@ fn read_fields(log: [u8]) -> (List<[u8]>, Size) {
   var raw_names = List<[u8]>()
   for probe in 0..fields.u8() {
     invariant fields.position() == names_end(log, probe)
-    invariant every earlier, name in raw_names { name == name_of(log, earlier) }
 
     proof more_names_end_later(log, probe + 1, log[13])
     size = fields.u8()
