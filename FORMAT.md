@@ -23,7 +23,7 @@ Probes are numbered from 0 in this order, and no two have the same name. The hea
 
 | Bytes | Type | Meaning |
 |-|-|-|
-| 1 | u8 | The marker 0xFE, which never occurs in UTF-8, so no label can pass for a record |
+| 1 | u8 | The marker 0xFE, which never occurs in UTF-8, so no record can start inside a label |
 | 1 | ASCII | The kind: `R`, `E` or `Z` |
 | 1 | u8 | The size of the payload in bytes |
 | varies | | The payload |
@@ -53,3 +53,5 @@ A damaged header is fatal, since no record can be verified without it. Any other
 | Bytes after the end record | Ignores them. |
 
 Records aren't numbered, so if whole ones are removed from the middle of a log, it looks as if they were never written.
+
+A time can hold the marker. So an event can be made on purpose whose time and label spell another record, with the right checksum. That record is read if the event around it is damaged.

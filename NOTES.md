@@ -3,6 +3,9 @@
 ## Open questions
 - **What is "silent longer than the user allows"?** It's taken to be the whole time between the two readings around a row, and not the time since the earlier one. So a long silence is empty from end to end. A silence of exactly the allowed length is still bridged.
 - **What if two events have the same time?** Each gets a row, so that time appears twice. At most one of those rows is a regular one.
+- **Is an event that's logged twice one event?** It gets two rows, even with the same time and label, though a repeated reading counts once. The alternative is to merge them.
+- **Should labels be exact, or safe in a spreadsheet?** They're made safe, so `+10% fan` becomes `'+10% fan`, and `a;-b` becomes `a;'-b`. A script that reads the CSV sees that `'` too. The alternative is an option for exact labels.
+- **Does the format need to tell more kinds of damage?** Whole records that were removed go unnoticed. If an unfinished log is followed by another with the same batch number and probes, the two are merged, with only a warning about skipped bytes. Numbering the records would show both, but needs a version 2.
 
 ## Rules that must always hold
 1. An estimate is never passed off as a measurement: it's always marked as interpolated, and a temperature that's marked as measured is what that probe read at exactly that time.
@@ -24,4 +27,5 @@
 - A label or a probe's name that a spreadsheet would run as a formula gets a `'` in front, and so does such a part after a comma or a semicolon inside it. In a row that has such a label or a negative temperature, every cell may be quoted.
 - Damage is reported before the CSV is written. A damaged stretch gets one line, with the problem that was found at its start.
 - If standard error is redirected to the log, the command exits with 2 and says nothing, since a message would change the log.
+- If a run with `--out FILE` is interrupted or killed, FILE is unchanged, but a hidden partial file stays beside it until FILE is next saved.
 - The whole log is held in memory, and the CSV isn't.

@@ -29,6 +29,7 @@ Build it with `stet build`, which writes tmp/main.
 | 1 | The log is damaged. What's intact was converted, and standard error lists the rest |
 | 2 | Nothing was converted: an option is wrong, the log or its header can't be read, or output would go into the log |
 | 3 | The CSV couldn't be written |
+| 141 | The reader of standard output stopped early, as `head` does |
 
 ## The columns
 
@@ -75,7 +76,7 @@ Proved of the command, for whatever options were parsed:
 Where the proofs stop:
 
 - "Intact" means that the checksum matches. Damage that happens to keep a CRC-32 right, or that removes whole records, can't be seen.
-- The claims restate FORMAT.md, mostly in src/layout.stet and at the end of src/records.stet. That they say the same is tested with two separate writers.
+- The claims restate FORMAT.md, mostly in src/layout.stet and in the spec functions of src/header.stet and src/records.stet. That they say the same is tested with two separate writers.
 - They rely on the claims of Stet's own libraries. Apart from the header and record readers, they're about runs that don't crash.
 
 Only tested:
